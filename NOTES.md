@@ -1,0 +1,26 @@
+# Notes
+
+## Open questions
+SPEC.md leaves these open. Each says what the program does today.
+
+1. **Do sequence numbers restart when the server reboots?** They're taken to be unique over the
+   whole burn-in. If two lines give one number to different ranks of the layout, the first is
+   counted and the second is reported as a conflict. If they give it to the same rank, the second
+   looks like any repeat, so a log whose numbers restart is undercounted.
+2. **Should a machine pass when events were outside its layout?** SPEC.md rejects only for a budget,
+   so the verdict is pass. But a wrong layout can hide bad memory, so a pass with such events, or
+   with conflicts, exits with 3 and not 0.
+3. **Does an event outside the layout use up its sequence number?** No. A later line with that
+   number and a rank of the layout is counted, so that a garbled line can't hide a real error.
+4. **Which rank is replaced when several are over budget, or only the machine is?** The one with the
+   most errors, and the first in the layout on a tie. The report marks every rank that's over.
+5. **Can ranks have different budgets?** No. There's one budget for each rank and one for the machine.
+
+## Rules that must always hold
+1. A slot's tally is the sum of its ranks' tallies, and the machine's is the sum of its slots'.
+2. Every event in the layout is counted in exactly one rank, the one that it names, and stays there.
+3. An event for a slot or rank that isn't in the layout is reported and never counted.
+4. An event is counted once, however many lines repeat its sequence number.
+5. A machine is rejected exactly when some rank or the machine's total is over its budget.
+6. A rejection names a rank that has errors, and no other rank has more.
+7. No verdict is given on a layout or a log that couldn't be read in full.
