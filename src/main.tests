@@ -105,3 +105,81 @@ test "a report that can't be delivered isn't a pass" with scenarios {
     expect process.wait_for_exit(1m) == 2
   })
 }
+
+test "a failing disk gives the right report or no verdict" with scenarios {
+  with_tool(() => {
+    write_file("monday", "1 A1 0\n2 A1 0\n")
+    write_file("tuesday", "3 A1 0\n")
+    command = "{budgets} layout monday tuesday"
+    right = run_command(command)
+    expect right.exit_code == 1
+
+    // The command writes no files, so a kill or a power loss leaves nothing to check.
+    ran = simulate(except: [:crash, :power_loss], () => run_command(command))
+    expect ran == right or (ran.exit_code == 2 and ran.stdout == "")
+  })
+}
+
+// The values are few, so that lines often share a number or a rank, or fall outside the layout.
+type Few = Int where 0 <= it <= 7
+type LineRank = Int where 0 <= it <= 1
+type LineSlot = a | b | c
+data Line { sequence: Few, slot: LineSlot, rank: LineRank }
+
+fn Line.is_in_layout(self) -> Bool { @slot is :a or (@slot is :b and @rank == 0) }
+
+// Works out the output from the spec's words, with none of the program's code.
+test "the command agrees with a plain model" (
+  lines: List<Line>,
+  rank_budget: Few,
+  machine_budget: Few,
+) with scenarios {
+  var counted = List<Line>(), repeated = 0, conflicting = 0
+  for line in lines.filter(line => line.is_in_layout()) {
+    if counted.has(line) {
+      repeated += 1
+    } else if counted.any(earlier => earlier.sequence == line.sequence) {
+      conflicting += 1
+    } else {
+      counted.push(line)
+    }
+  }
+
+  outside = lines.count(line => not line.is_in_layout())
+  a0 = counted.count(line => line.slot is :a and line.rank == 0)
+  a1 = counted.count(line => line.slot is :a and line.rank == 1)
+  b0 = counted.count(line => line.slot is :b)
+  most = max(a0, max(a1, b0))
+  worst = if a0 == most { "a rank 0" } else if a1 == most { "a rank 1" } else { "b rank 0" }
+  is_rejected = most > rank_budget or counted.size > machine_budget
+
+  expected = """
+    slot rank errors
+    a 0 {marked(a0, rank_budget)}
+    a 1 {marked(a1, rank_budget)}
+    a all {a0 + a1}
+    b 0 {marked(b0, rank_budget)}
+    b all {b0}
+    machine all {marked(counted.size, machine_budget)}
+
+    budget: {rank_budget} for each rank, {machine_budget} for the machine
+    not counted: {repeated} repeated, {conflicting} conflicting, {outside} outside the layout
+    verdict: {if is_rejected { "reject, replace slot {worst}" } else { "pass" }}
+    """
+
+  with_tool(() => {
+    write_file("layout", "a 0 1\nb 0\n")
+    ran = run_command(
+      "--rank-budget {rank_budget} --machine-budget {machine_budget} layout -",
+      input: lines.map(line => "{line.sequence} {line.slot.name} {line.rank}").join("\n"),
+    )
+
+    expect ran.stdout.lines().map(line => line.words().list().join(" ")).join("\n") == expected
+    expect ran.stderr.lines().size == conflicting + outside
+    expect ran.exit_code == if is_rejected { 1 } else if conflicting + outside > 0 { 3 } else { 0 }
+  })
+}
+
+fn marked(errors: Int, budget: Int) -> Text {
+  if errors > budget { "{errors} over budget" } else { "{errors}" }
+}
