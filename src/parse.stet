@@ -7,6 +7,7 @@ import ./tally { Event, Layout, Location, Rank }
 
 pub table Problem | message: LogLine {
   not_utf8        | "the line isn't UTF-8"
+  bad_line_end    | "a line must end with LF or CR LF"
   not_an_event    | "expected SEQUENCE SLOT RANK"
   bad_sequence    | "a sequence number must be a whole number from 0 to 2^64 - 1"
   bad_rank        | "a rank must be a whole number that fits in 64 bits"
@@ -42,6 +43,8 @@ pub fn log_line(line: [u8]) -> Event? fails Problem {
 }
 
 fn words_of(line: [u8]) -> List<Str> fails Problem {
+  // A log whose lines end with just CR arrives as one line, which could pass for one long comment.
+  if line.trim().has('\r') { fail :bad_line_end }
   if line.trim_start().starts_with("#") { return [] }
   text = line.utf8() else fail :not_utf8
   text.words().list()

@@ -37,6 +37,10 @@ test "a log line that isn't an event is refused" {
   expect log_line(['1', ' ', 0xff, ' ', '0']) fails :not_utf8
 }
 
+test "a comment can't swallow a log whose lines end with just CR" {
+  expect log_line("# burn-in\r1 A1 0\r") fails :bad_line_end
+}
+
 test "any event reads back from its line" (sequence: u64, slot: u16, rank: Rank) {
   expect log_line("{sequence} DIMM#{slot} {rank}") == event(sequence, "DIMM#{slot}", rank)
 }
