@@ -24,3 +24,14 @@ SPEC.md leaves these open. Each says what the program does today.
 5. A machine is rejected exactly when some rank or the machine's total is over its budget.
 6. A rejection names a rank that has errors, and no other rank has more.
 7. No verdict is given on a layout or a log that couldn't be read in full.
+
+## Other rules
+- Each line of a log is one error. A line with a fourth word is refused, since that might be a count.
+- Slots' names are compared exactly, so `a1` isn't `A1`. They can't hold spaces or begin with `#`.
+- A rank is a signed 64-bit whole number, and a sequence number an unsigned one. `07` is the same
+  as `7`. Sequence numbers may have gaps, and may come in any order.
+- A layout is refused if it lists a slot twice, lists a rank twice in one slot, or has no ranks at
+  all. A slot with no ranks is an empty slot.
+- At least one log has to be named. An empty log passes.
+- Every line outside the layout gets a warning, even if it repeats an earlier one.
+- Files are UTF-8, with or without a byte-order mark. A line that ends with just CR is refused.
