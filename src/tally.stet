@@ -84,6 +84,11 @@ pub fn Tally.has(self, at: Location) -> Bool { @errors_at(at) is not none }
 
 // Returns a rank's tally, or none if the layout doesn't have that rank.
 pub fn Tally.errors_at(self, at: Location) -> Size? {
+  // Other claims rely on this lookup, so it's tied to the entries.
+  claim if result is some(errors) {
+    errors == maps.count(@counted, entry => entry.slot == at.slot and entry.rank == at.rank)
+  }
+
   slot = try @slots.get(at.slot)
   slot.ranks.get(at.rank)
 }
