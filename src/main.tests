@@ -9,6 +9,8 @@ fn with_tool(scene: fn()) {
 
 fn run_on(log: Str) -> CommandResult { run_command("{budgets} layout -", input: log) }
 
+fn day_names(count: Size) -> List<Text> { List.filled_by(count, day => "day{day}") }
+
 fn no_verdict(message: Str) -> CommandResult {
   CommandResult { exit_code: 2, stderr: "error-budget: {message}\n" }
 }
@@ -32,6 +34,28 @@ test "logs that overlap count each event once" with scenarios {
 
       """
     expect run_command("{budgets} layout monday tuesday") == CommandResult { stdout: expected }
+  })
+}
+
+test "bad memory is found in any one of many logs" with scenarios {
+  with_tool(() => {
+    days = day_names(12)
+    for day in days { write_file(day, "") }
+    write_file(days[each(0..12)], "1 A1 1\n2 A1 1\n3 A1 1\n")
+    ran = run_command("{budgets} layout {days.join(" ")}")
+    expect ran.exit_code == 1 and ran.stdout.ends_with("verdict: reject, replace slot A1 rank 1\n")
+  })
+}
+
+test "damage to any one of many logs stops the verdict, even after a budget is spent"
+    with scenarios {
+  with_tool(() => {
+    days = day_names(5)
+    for day in days { write_file(day, "1 A1 1\n2 A1 1\n3 A1 1\n") }
+    damaged = days[each(0..5)]
+    write_file(damaged, "4 A1")
+    expect run_command("{budgets} layout {days.join(" ")}")
+      == no_verdict("{damaged}:1: expected SEQUENCE SLOT RANK")
   })
 }
 
@@ -130,10 +154,12 @@ fn Line.is_in_layout(self) -> Bool { @slot is :a or (@slot is :b and @rank == 0)
 
 // Works out the output from the spec's words, with none of the program's code.
 test "the command agrees with a plain model" (
-  lines: List<Line>,
+  earlier_logs: List<List<Line>>,
+  last_log: List<Line>,
   rank_budget: Few,
   machine_budget: Few,
 ) with scenarios {
+  lines = earlier_logs.flat_map(log => log) + last_log
   var counted = List<Line>(), repeated = 0, conflicting = 0
   for line in lines.filter(line => line.is_in_layout()) {
     if counted.has(line) {
@@ -169,15 +195,21 @@ test "the command agrees with a plain model" (
 
   with_tool(() => {
     write_file("layout", "a 0 1\nb 0\n")
+    days = day_names(earlier_logs.size)
+    for day, log in earlier_logs { write_file(days[day], log_text(log)) }
     ran = run_command(
-      "--rank-budget {rank_budget} --machine-budget {machine_budget} layout -",
-      input: lines.map(line => "{line.sequence} {line.slot.name} {line.rank}").join("\n"),
+      "--rank-budget {rank_budget} --machine-budget {machine_budget} layout {days.join(" ")} -",
+      input: log_text(last_log),
     )
 
     expect ran.stdout.lines().map(line => line.words().list().join(" ")).join("\n") == expected
     expect ran.stderr.lines().size == conflicting + outside
     expect ran.exit_code == if is_rejected { 1 } else if conflicting + outside > 0 { 3 } else { 0 }
   })
+}
+
+fn log_text(log: [Line]) -> Text {
+  log.map(line => "{line.sequence} {line.slot.name} {line.rank}").join("\n")
 }
 
 fn marked(errors: Int, budget: Int) -> Text {

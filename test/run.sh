@@ -24,3 +24,9 @@ echo '3 C1 0' | expect_run 3 'verdict: pass' log -
 grep -qF -- "-:1: event 3 for slot C1 rank 0 isn't counted" err
 expect_run 2 '' log missing
 expect_run 2 '' log .
+
+# Three months of daily logs, where only the last has the error that's one too many.
+for day in $(seq 10 99); do cp log "day$day"; done
+expect_run 0 'verdict: pass' day*
+echo '3 B1 0' >> day99
+expect_run 1 'verdict: reject, replace slot B1 rank 0' day*
