@@ -62,6 +62,7 @@ fn exit_code(verdict: Verdict, uncounted: Uncounted) -> u8 {
   claim (result == 1) == (verdict is :reject(_))
   claim (result == 0)
     == (verdict is :pass and uncounted.conflicting + uncounted.outside_layout == 0)
+  claim (result == 3) == (verdict is :pass and uncounted.conflicting + uncounted.outside_layout > 0)
 
   match verdict {
     :reject(_) => 1
@@ -71,6 +72,12 @@ fn exit_code(verdict: Verdict, uncounted: Uncounted) -> u8 {
 }
 
 fn run(options: Options) -> u8 {
+  // Each log is read in its turn, and nothing is judged unless all of them were read.
+  claim before read_log(log, _, _) { identical(options.logs.get(read_log.calls.size), some(log)) }
+  claim before judge(_, _) {
+    read_log.calls.size == options.logs.size and read_log never failed
+  }
+
   var tally = Tally.new(read_layout(options.layout)), uncounted = Uncounted {}
   for log in options.logs { read_log(log, edit tally, edit uncounted) }
 
@@ -83,6 +90,13 @@ fn run(options: Options) -> u8 {
 fn say(message: Str) { Log.line("error-budget: {system.unquoted_line(message)}") }
 
 fn main() -> u8 {
+  // Once the options are accepted, the exit code is the verdict's, or 2 if there's no verdict.
+  claim cli.read failed _ or run failed _ or run returned result
+  claim if run failed _ { result == 2 }
+  claim before run(given) {
+    any cli.read<Options>(_, _, _, _, _) returned options { identical(given, options) }
+  }
+
   options = cli.read<Options>("error-budget") catch e { return cli.report(e) }
   run(options) catch e {
     match e {
