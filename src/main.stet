@@ -6,9 +6,10 @@ must only panic explicitly
 import cli
 import io
 import system
+import ./burn_in { BurnIn, Uncounted }
 import ./parse
-import ./report { Uncounted }
-import ./tally { Layout, Tally }
+import ./report
+import ./tally { Layout }
 import ./verdict { Budget, Verdict, judge }
 
 // Tallies a server's corrected memory errors, and passes or rejects it. Exits with 0 for a pass,
@@ -48,11 +49,10 @@ fn read_layout(file: cli.File) -> Layout {
   layout
 }
 
-fn read_log(log: cli.FileOrDash, edit tally: Tally, edit uncounted: Uncounted) {
+fn read_log(log: cli.FileOrDash, edit burn_in: BurnIn) {
   read_lines(log.path(), log.text(), (line, number) => {
     event = parse.log_line(line) else return
-    outcome = tally.record(event)
-    uncounted.note(outcome)
+    outcome = burn_in.record(event)
     if report.warning(event, outcome) is some(warning) { say("{log.text()}:{number}: {warning}") }
   })
 }
@@ -73,18 +73,18 @@ fn exit_code(verdict: Verdict, uncounted: Uncounted) -> u8 {
 
 fn run(options: Options) -> u8 {
   // Each log is read in its turn, and nothing is judged unless all of them were read.
-  claim before read_log(log, _, _) { identical(options.logs.get(read_log.calls.size), some(log)) }
+  claim before read_log(log, _) { identical(options.logs.get(read_log.calls.size), some(log)) }
   claim before judge(_, _) {
     read_log.calls.size == options.logs.size and read_log never failed
   }
 
-  var tally = Tally.new(read_layout(options.layout)), uncounted = Uncounted {}
-  for log in options.logs { read_log(log, edit tally, edit uncounted) }
+  var burn_in = BurnIn.new(read_layout(options.layout))
+  for log in options.logs { read_log(log, edit burn_in) }
 
   budget = Budget { rank: options.rank_budget, machine: options.machine_budget }
-  verdict = judge(tally, budget)
-  io.write_stdout(report.text(tally, budget, uncounted, verdict))
-  exit_code(verdict, uncounted)
+  verdict = judge(burn_in.tally, budget)
+  io.write_stdout(report.text(burn_in.tally, budget, burn_in.uncounted, verdict))
+  exit_code(verdict, burn_in.uncounted)
 }
 
 fn say(message: Str) { Log.line("error-budget: {system.unquoted_line(message)}") }

@@ -4,23 +4,9 @@ must only panic explicitly
 
 import printf
 import unicode
+import ./burn_in { Uncounted }
 import ./tally { Event, Location, Outcome, Tally }
 import ./verdict { Budget, Verdict }
-
-// How many lines of the logs had an event that wasn't counted, by the reason.
-pub data Uncounted { repeated: Size = 0, conflicting: Size = 0, outside_layout: Size = 0 }
-
-pub fn Uncounted.note(edit self, outcome: Outcome) {
-  match outcome {
-    :counted => {}
-    :repeated => @repeated += 1
-    :conflict(_) => @conflicting += 1
-    :outside_layout => @outside_layout += 1
-  }
-}
-
-// Whether real errors may be missing from the tallies. Plain repeats are normal, as logs overlap.
-pub fn Uncounted.may_hide_errors(self) -> Bool { @conflicting > 0 or @outside_layout > 0 }
 
 // Returns what to tell the engineer about an event, or none if there's nothing odd about it.
 pub fn warning(event: Event, outcome: Outcome) -> Text? {

@@ -1,3 +1,4 @@
+import ./burn_in { BurnIn }
 import ./verdict { judge }
 
 fn event(sequence: u64, slot: Str, rank: Int) -> Event {
@@ -5,11 +6,10 @@ fn event(sequence: u64, slot: Str, rank: Int) -> Event {
 }
 
 fn report_of(events: [Event], budget: Budget) -> Text {
-  var tally =
-    Tally.new(Map.of_pairs([("A1", Set.of([0, 1])), ("A2", Set<Int>()), ("B1", Set.of([0]))]))
-  var uncounted = Uncounted {}
-  for entry in events { uncounted.note(tally.record(entry)) }
-  text(tally, budget, uncounted, judge(tally, budget))
+  var burn_in =
+    BurnIn.new(Map.of_pairs([("A1", Set.of([0, 1])), ("A2", Set<Int>()), ("B1", Set.of([0]))]))
+  for entry in events { _ = burn_in.record(entry) }
+  text(burn_in.tally, budget, burn_in.uncounted, judge(burn_in.tally, budget))
 }
 
 test "a report has every tally, and marks each one that's over its budget" {
