@@ -3,6 +3,7 @@
 must only panic explicitly
 
 import ./tally { Event, Layout, Location, Outcome, Tally }
+import ./verdict { Budget, judge }
 
 // How many lines of the logs had an event that wasn't counted, by the reason.
 pub data Uncounted { repeated: Size = 0, conflicting: Size = 0, outside_layout: Size = 0 }
@@ -26,7 +27,13 @@ pub spec fn is_in(layout: Layout, at: Location) -> Bool {
 // The errors that a stream stands for. Of its events in the layout, they're the first with each
 // sequence number.
 pub spec fn errors_in(layout: Layout, events: [Event]) -> [Event] {
-  // No error is made up, or counted twice.
+  // No error is missed, made up or counted twice.
+  claim every event in events {
+    if is_in(layout, event.location) {
+      any error in result { error.sequence == event.sequence }
+    }
+  }
+
   claim every error in result { events.has(error) and is_in(layout, error.location) }
   claim every i in 0..result.size {
     every j in 0..i { result[i].sequence != result[j].sequence }
@@ -111,4 +118,49 @@ pub fn BurnIn.record(edit self, event: Event) -> Outcome {
   }
 
   outcome
+}
+
+// Whether a stream has more errors than a budget allows, in the machine or in some rank.
+pub spec fn is_over(errors: [Event], budget: Budget) -> Bool {
+  errors.size > budget.machine or any error in errors {
+    errors.count(other => other.location == error.location) > budget.rank
+  }
+}
+
+// A machine is rejected exactly when its stream of events is over budget.
+pub proof fn verdict_follows_the_stream(burn_in: BurnIn, budget: Budget) {
+  claim (judge(burn_in.tally, budget) is :reject(_)) == is_over(burn_in.errors(), budget)
+}
+
+// There's no warning exactly when every event is counted, in the rank that it names.
+pub proof fn no_error_is_hidden(burn_in: BurnIn) {
+  claim burn_in.uncounted.may_hide_errors()
+    == any event in burn_in.events { not burn_in.is_counted(event) }
+}
+
+// Whatever a later log holds, it can't take back an error, or save a machine that's over budget.
+pub proof fn later_events_undo_nothing(
+  layout: Layout,
+  events: [Event],
+  later: [Event],
+  budget: Budget,
+) {
+  claim errors_in(layout, events).is_prefix_of(errors_in(layout, events + later))
+  claim if is_over(errors_in(layout, events), budget) {
+    is_over(errors_in(layout, events + later), budget)
+  }
+}
+
+// Logs that overlap can't condemn good memory: events that were seen before add no errors.
+pub proof fn repeats_add_nothing(layout: Layout, events: [Event], again: [Event]) {
+  require every event in again { events.has(event) }
+
+  claim errors_in(layout, events + again) == errors_in(layout, events)
+
+  if again.last() is some(last) {
+    earlier = again[..again.size - 1]
+    repeats_add_nothing(layout, events, earlier)
+    prove (events + again)[..events.size + earlier.size] == events + earlier
+    prove events.has(last)
+  }
 }
