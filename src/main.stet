@@ -9,7 +9,7 @@ import system
 import ./burn_in { BurnIn, Uncounted }
 import ./parse
 import ./report
-import ./tally { Layout }
+import ./tally { Event, Layout }
 import ./verdict { Budget, Verdict, judge }
 
 // Tallies a server's corrected memory errors, and passes or rejects it. Exits with 0 for a pass,
@@ -50,11 +50,45 @@ fn read_layout(file: cli.File) -> Layout {
 }
 
 fn read_log(log: cli.FileOrDash, edit burn_in: BurnIn) {
+  claim before io.reader_or_stdin(path) { identical(path, log.path()) }
+  claim if succeeds {
+    io.Reader.each_line returned _ and parse.log_line never failed
+  }
+
+  // The burn-in keeps what it had, and gains just the events that were read.
+  claim identical(burn_in.layout, old burn_in.layout)
+  claim (old burn_in.events).is_prefix_of(burn_in.events)
+  claim if succeeds {
+    every parse.log_line(_) returned found {
+      if found is some(event) { burn_in.events.has(event) }
+    }
+  }
+
+  claim every event in burn_in.events { (old burn_in.events).has(event) or was_read(event) }
+
   read_lines(log.path(), log.text(), (line, number) => {
-    event = parse.log_line(line) else return
-    outcome = burn_in.record(event)
-    if report.warning(event, outcome) is some(warning) { say("{log.text()}:{number}: {warning}") }
+    record_line(edit burn_in, line, log.text(), number)
   })
+}
+
+spec fn was_read(event: Event) -> Bool {
+  any parse.log_line(_) returned found { found == event }
+}
+
+fn record_line(edit burn_in: BurnIn, line: [u8], name: Str, number: Size) {
+  claim fails == (parse.log_line(line) fails _)
+  claim identical(burn_in.layout, old burn_in.layout)
+
+  // A line's event is recorded once, and gets a warning unless it's counted where it says.
+  claim if parse.log_line(line) returns some(event) {
+    burn_in.events == old burn_in.events + [event] and (say called) == not burn_in.is_counted(event)
+  } else {
+    identical(burn_in, old burn_in) and say never called
+  }
+
+  event = parse.log_line(line) else return
+  outcome = burn_in.record(event)
+  if report.warning(event, outcome) is some(warning) { say("{name}:{number}: {warning}") }
 }
 
 fn exit_code(verdict: Verdict, uncounted: Uncounted) -> u8 {
