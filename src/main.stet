@@ -6,7 +6,7 @@ must only panic explicitly
 import cli
 import io
 import system
-import ./burn_in { BurnIn, Uncounted }
+import ./burn_in { BurnIn, Uncounted, is_over, no_error_is_hidden, verdict_follows_the_stream }
 import ./parse
 import ./report
 import ./tally { Event, Layout }
@@ -105,6 +105,33 @@ fn exit_code(verdict: Verdict, uncounted: Uncounted) -> u8 {
   }
 }
 
+// Prints the report, and returns the exit code.
+fn conclude(burn_in: BurnIn, budget: Budget) -> u8 {
+  // The exit code follows from the stream of events.
+  claim if succeeds {
+    result
+      == if is_over(burn_in.errors(), budget) {
+        1
+      } else if every event in burn_in.events { burn_in.is_counted(event) } {
+        0
+      } else {
+        3
+      }
+  }
+
+  // It's only given once the report on the same burn-in has been printed.
+  claim if succeeds {
+    io.printed()
+      == report.text(burn_in.tally, budget, burn_in.uncounted, judge(burn_in.tally, budget)).bytes
+  }
+
+  proof verdict_follows_the_stream(burn_in, budget)
+  proof no_error_is_hidden(burn_in)
+  verdict = judge(burn_in.tally, budget)
+  io.write_stdout(report.text(burn_in.tally, budget, burn_in.uncounted, verdict))
+  exit_code(verdict, burn_in.uncounted)
+}
+
 fn run(options: Options) -> u8 {
   // Each log is read in its turn, and nothing is judged unless all of them were read.
   claim before read_log(log, _) { identical(options.logs.get(read_log.calls.size), some(log)) }
@@ -112,13 +139,31 @@ fn run(options: Options) -> u8 {
     read_log.calls.size == options.logs.size and read_log never failed
   }
 
+  // What's judged is the layout and the budgets that were given, and the events of all the logs.
+  claim if succeeds { conclude returned result }
+  claim before conclude(_, budget) {
+    budget.rank == options.rank_budget and budget.machine == options.machine_budget
+  }
+
+  claim before conclude(judged, _) {
+    any read_layout(file) returned layout {
+      identical(file, options.layout) and identical(layout, judged.layout)
+    }
+  }
+
+  claim before conclude(judged, _) {
+    every parse.log_line(_) returned found {
+      if found is some(event) { judged.events.has(event) }
+    }
+  }
+
+  claim before conclude(judged, _) {
+    every event in judged.events { was_read(event) }
+  }
+
   var burn_in = BurnIn.new(read_layout(options.layout))
   for log in options.logs { read_log(log, edit burn_in) }
-
-  budget = Budget { rank: options.rank_budget, machine: options.machine_budget }
-  verdict = judge(burn_in.tally, budget)
-  io.write_stdout(report.text(burn_in.tally, budget, burn_in.uncounted, verdict))
-  exit_code(verdict, burn_in.uncounted)
+  conclude(burn_in, Budget { rank: options.rank_budget, machine: options.machine_budget })
 }
 
 fn say(message: Str) { Log.line("error-budget: {system.unquoted_line(message)}") }

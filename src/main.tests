@@ -149,53 +149,95 @@ type Few = Int where 0 <= it <= 7
 type LineRank = Int where 0 <= it <= 1
 type LineSlot = a | b | c
 data Line { sequence: Few, slot: LineSlot, rank: LineRank }
+data ModelSlot { slot: LineSlot, ranks: List<LineRank> }
 
-fn Line.is_in_layout(self) -> Bool { @slot is :a or (@slot is :b and @rank == 0) }
-
-// Works out the output from the spec's words, with none of the program's code.
 test "the command agrees with a plain model" (
   earlier_logs: List<List<Line>>,
   last_log: List<Line>,
   rank_budget: Few,
   machine_budget: Few,
 ) with scenarios {
-  lines = earlier_logs.flat_map(log => log) + last_log
-  var counted = List<Line>(), repeated = 0, conflicting = 0
-  for line in lines.filter(line => line.is_in_layout()) {
-    if counted.has(line) {
-      repeated += 1
-    } else if counted.any(earlier => earlier.sequence == line.sequence) {
-      conflicting += 1
-    } else {
-      counted.push(line)
+  layout = [ModelSlot { slot: :a, ranks: [0, 1] }, ModelSlot { slot: :b, ranks: [0] }]
+  expect_model(layout, earlier_logs, last_log, rank_budget, machine_budget)
+}
+
+// Slots and ranks come in any order here, which decides a tie, and a slot may be empty.
+test "the command agrees with a plain model on any layout" (
+  first: (LineSlot, LineRank),
+  others: List<(LineSlot, LineRank?)>,
+  log: List<Line>,
+  rank_budget: Few,
+  machine_budget: Few,
+) with scenarios {
+  var slots = Map<LineSlot, List<LineRank>>()
+  for (slot, listed) in others {
+    edit ranks = slots.get_or_insert(slot, [])
+    if listed is some(rank) { ranks.push_unique(rank) }
+  }
+
+  // A layout with no ranks at all is refused, which another test checks.
+  slots.get_or_insert(first.0, []).push_unique(first.1)
+  layout = slots.map((slot, ranks) => ModelSlot { slot, ranks })
+  expect_model(layout, [], log, rank_budget, machine_budget)
+}
+
+// Works out the output from the spec's words, with none of the program's code. The last log is
+// given on standard input.
+fn expect_model(
+  layout: [ModelSlot],
+  earlier_logs: [List<Line>],
+  last_log: List<Line>,
+  rank_budget: Few,
+  machine_budget: Few,
+) {
+  days = day_names(earlier_logs.size)
+  var counted = List<Line>(), repeated = 0, conflicting = 0, outside = 0, warnings = ""
+  for day, log in earlier_logs + [last_log] {
+    for index, line in log {
+      warning = "error-budget: {days.get(day) else "-"}:{index + 1}: event {line.sequence} "
+        + "for {place(line.slot, line.rank)} isn't counted"
+      if not layout.any(entry => entry.slot == line.slot and entry.ranks.has(line.rank)) {
+        outside += 1
+        warnings.add("{warning}: it isn't in the layout\n")
+      } else if counted.has(line) {
+        repeated += 1
+      } else if counted.first_where(earlier => earlier.sequence == line.sequence) is some(first) {
+        conflicting += 1
+        warnings.add(
+          "{warning}: that number is already counted in {place(first.slot, first.rank)}\n"
+        )
+      } else {
+        counted.push(line)
+      }
     }
   }
 
-  outside = lines.count(line => not line.is_in_layout())
-  a0 = counted.count(line => line.slot is :a and line.rank == 0)
-  a1 = counted.count(line => line.slot is :a and line.rank == 1)
-  b0 = counted.count(line => line.slot is :b)
-  most = max(a0, max(a1, b0))
-  worst = if a0 == most { "a rank 0" } else if a1 == most { "a rank 1" } else { "b rank 0" }
+  var rows = "", ranks = List<(Text, Int)>()
+  for entry in layout {
+    for rank in entry.ranks {
+      errors = counted.count(line => line.slot == entry.slot and line.rank == rank)
+      rows.add("{entry.slot.name} {rank} {marked(errors, rank_budget)}\n")
+      ranks.push((place(entry.slot, rank), errors))
+    }
+
+    rows.add("{entry.slot.name} all {counted.count(line => line.slot == entry.slot)}\n")
+  }
+
+  ranks.sort_by(rank => -rank.1)  // The sort is stable, so a tie keeps the layout's order.
+  (worst, most) = ranks[0]
   is_rejected = most > rank_budget or counted.size > machine_budget
 
   expected = """
     slot rank errors
-    a 0 {marked(a0, rank_budget)}
-    a 1 {marked(a1, rank_budget)}
-    a all {a0 + a1}
-    b 0 {marked(b0, rank_budget)}
-    b all {b0}
-    machine all {marked(counted.size, machine_budget)}
+    {rows}machine all {marked(counted.size, machine_budget)}
 
     budget: {rank_budget} for each rank, {machine_budget} for the machine
     not counted: {repeated} repeated, {conflicting} conflicting, {outside} outside the layout
-    verdict: {if is_rejected { "reject, replace slot {worst}" } else { "pass" }}
+    verdict: {if is_rejected { "reject, replace {worst}" } else { "pass" }}
     """
 
   with_tool(() => {
-    write_file("layout", "a 0 1\nb 0\n")
-    days = day_names(earlier_logs.size)
+    write_file("layout", layout.map(entry => entry.text()).join("\n"))
     for day, log in earlier_logs { write_file(days[day], log_text(log)) }
     ran = run_command(
       "--rank-budget {rank_budget} --machine-budget {machine_budget} layout {days.join(" ")} -",
@@ -203,10 +245,14 @@ test "the command agrees with a plain model" (
     )
 
     expect ran.stdout.lines().map(line => line.words().list().join(" ")).join("\n") == expected
-    expect ran.stderr.lines().size == conflicting + outside
+    expect ran.stderr == warnings
     expect ran.exit_code == if is_rejected { 1 } else if conflicting + outside > 0 { 3 } else { 0 }
   })
 }
+
+fn place(slot: LineSlot, rank: LineRank) -> Text { "slot {slot.name} rank {rank}" }
+
+fn ModelSlot.text(self) -> Text { "{@slot.name} {@ranks.map(rank => "{rank}").join(" ")}" }
 
 fn log_text(log: [Line]) -> Text {
   log.map(line => "{line.sequence} {line.slot.name} {line.rank}").join("\n")

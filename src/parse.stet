@@ -19,20 +19,65 @@ pub table Problem | message: LogLine {
 pub fn add_layout_line(edit layout: Layout, line: [u8]) fails Problem {
   claim if fails { identical(layout, old layout) }
 
+  // A line adds its slot, with just the ranks that it lists, and never replaces an earlier slot.
+  claim every name, ranks in old layout { identical(layout.get(name), some(ranks)) }
+  claim if is_skipped(line) {
+    identical(layout, old layout)
+  } else if succeeds {
+    layout.size == (old layout).size + 1 and any name, ranks in layout {
+      not (old layout).has(name) and lists_slot(line.word_list(), name, ranks)
+    }
+  }
+
   words = words_of(line)
   name = words.first() else return
   if layout.has(name) { fail :repeated_slot }
 
   var ranks = Set<Rank>()
-  for word in words[1..] {
+  for done, word in words[1..] {
+    invariant ranks.size == done
+    invariant every i in 1..=done {
+      any rank in ranks { parsed_int(words[i]) == rank }
+    }
+
+    invariant every rank in ranks {
+      any i in 1..=done { parsed_int(words[i]) == rank }
+    }
+
     if not ranks.add(rank_of(word)) { fail :repeated_rank }
   }
 
+  prove lists_slot(line.word_list(), name, ranks)
   layout[name] = ranks
+}
+
+spec fn lists_slot(words: [List<u8>], name: Str, ranks: Set<Rank>) -> Bool {
+  words.size == 1 + ranks.size
+    and words[0] == name.bytes
+    and (every i in 1..words.size {
+      any rank in ranks { parsed_int(words[i]) == rank }
+    })
+    and (every rank in ranks {
+      any i in 1..words.size { parsed_int(words[i]) == rank }
+    })
 }
 
 // Reads a line such as "17 A1 0". Returns none for a blank line or a comment.
 pub fn log_line(line: [u8]) -> Event? fails Problem {
+  spec parts = line.word_list()
+
+  // Only a blank line or a comment is skipped. Any other is refused, or is read as it's written.
+  claim if succeeds { (result is none) == is_skipped(line) }
+  claim if succeeds and result is some(event) {
+    parts.size == 3
+      and value_of_digits(parts[0], 10) == event.sequence
+      and parts[1] == event.location.slot.bytes
+      and parsed_int(parts[2]) == event.location.rank
+  }
+
+  // A well-formed line is never refused.
+  claim if line.utf8() is not none and not line.trim().has('\r') and is_event(parts) { succeeds }
+
   words = words_of(line)
   if words.is_empty() { return none }
 
@@ -42,7 +87,26 @@ pub fn log_line(line: [u8]) -> Event? fails Problem {
   Event { sequence, location: Location { slot, rank: rank_of(rank) } }
 }
 
+spec fn is_event(words: [List<u8>]) -> Bool {
+  words.size == 3
+    and words[0].size > 0
+    and (every c in words[0] { c is '0'..='9' })
+    and value_of_digits(words[0], 10) < 1 << 64
+    and parsed_int(words[2]) is some(rank)
+    and -(1 << 63) <= rank < 1 << 63
+}
+
+spec fn is_skipped(line: [u8]) -> Bool {
+  line.word_list().is_empty() or line.trim_start().starts_with("#")
+}
+
 fn words_of(line: [u8]) -> List<Str> fails Problem {
+  claim if succeeds { result.is_empty() == is_skipped(line) }
+  claim if succeeds and not is_skipped(line) {
+    result.size == line.word_list().size
+      and every i, word in result { word.bytes == line.word_list()[i] }
+  }
+
   // A log whose lines end with just CR arrives as one line, which could pass for one long comment.
   if line.trim().has('\r') { fail :bad_line_end }
   if line.trim_start().starts_with("#") { return [] }
