@@ -26,6 +26,20 @@ verdict: reject, replace slot DIMM_47 rank 3
 END
 tail -n 7 out | diff expected -
 
+# A pipe delivers the log in pieces that end anywhere, and no line is lost between them.
+code=0
+cat log | "$PROGRAM" --rank-budget 10000 --machine-budget 2000000 layout - log > piped || code=$?
+test "$code" = 1
+cmp out piped
+
+# Damage at the very end of a long log is still found, and its line is named.
+code=0
+{ cat log; printf '1920001 DIMM_0'; } \
+  | "$PROGRAM" --rank-budget 10000 --machine-budget 2000000 layout - > out 2> err || code=$?
+test "$code" = 2
+test ! -s out
+test "$(cat err)" = 'error-budget: -:1920002: expected SEQUENCE SLOT RANK'
+
 # With the wrong layout, every one of a flood of events still gets its warning.
 echo 'A1 0' > layout
 head -n 100000 log > part
