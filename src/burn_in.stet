@@ -160,7 +160,5 @@ pub proof fn repeats_add_nothing(layout: Layout, events: [Event], again: [Event]
   if again.last() is some(last) {
     earlier = again[..again.size - 1]
     repeats_add_nothing(layout, events, earlier)
-    prove (events + again)[..events.size + earlier.size] == events + earlier
-    prove events.has(last)
   }
 }
