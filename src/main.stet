@@ -40,6 +40,15 @@ fn read_lines(path: Path?, name: Str, handle: fn([u8], Size) fails parse.Problem
 }
 
 fn read_layout(file: cli.File) -> Layout {
+  claim before io.reader_or_stdin(path) { identical(path, some(file.path())) }
+  claim if succeeds {
+    io.Reader.each_line returned _ and parse.add_layout_line never failed
+  }
+
+  claim if succeeds {
+    any _, ranks in result { ranks.size > 0 }
+  }
+
   var layout: Layout = Map()
   read_lines(file.path(), file.text(), (line, _) => parse.add_layout_line(edit layout, line))
   if layout.all((_, ranks) => ranks.is_empty()) {

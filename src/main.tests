@@ -59,6 +59,23 @@ test "damage to any one of many logs stops the verdict, even after a budget is s
   })
 }
 
+test "a long line is read whole, in a layout or a log" with scenarios {
+  with_tool(() => {
+    gap = " ".repeat(each(300, 70_000))
+    write_file("layout", "A1 0{gap}1\n")
+    ran = run_on("1 A1 1\n2{gap}A1 1\n{gap}3 A1 1\n")
+    expect ran.exit_code == 1 and ran.stdout.ends_with("verdict: reject, replace slot A1 rank 1\n")
+  })
+}
+
+test "every slot of a long layout is counted" with scenarios {
+  with_tool(() => {
+    write_file("layout", List.filled_by(1000, n => "S{n} 0").join("\n"))
+    ran = run_on(List.filled_by(1000, n => "{n} S{n} 0").join("\n"))
+    expect ran.stderr == "" and ran.stdout.contains("machine   all    1000  over budget\n")
+  })
+}
+
 test "an empty log passes" with scenarios {
   with_tool(() => {
     ran = run_on("")
