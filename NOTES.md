@@ -23,7 +23,10 @@ SPEC.md leaves these open. Each says what the program does today.
 4. An event is counted once, however many lines repeat its sequence number.
 5. A machine is rejected exactly when some rank or the machine's total is over its budget.
 6. A rejection names a rank that has errors, and no other rank has more.
-7. No verdict is given on a layout or a log that couldn't be read in full.
+7. A verdict covers every log that's named. None is given on a layout or a log that couldn't be read
+   in full.
+8. Every event that isn't counted is in exactly one of the "not counted" figures. A pass exits with
+   0 only if all of them were plain repeats.
 
 ## Other rules
 - Each line of a log is one error. A line with a fourth word is refused, since that might be a count.
@@ -35,3 +38,5 @@ SPEC.md leaves these open. Each says what the program does today.
 - At least one log has to be named. An empty log passes.
 - Every line outside the layout gets a warning, even if it repeats an earlier one.
 - Files are UTF-8, with or without a byte-order mark. A line that ends with just CR is refused.
+- A file's last line needs no line end. So a log that's cut off between lines, or inside a rank's
+  digits, looks whole.

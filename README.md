@@ -45,38 +45,75 @@ A log of 20 million events takes about 4 seconds and 1.5 GB.
 
 ## Using the library
 
-src/tally.stet counts and src/verdict.stet decides. src/parse.stet and src/report.stet read and
-write the text above. None of them does any I/O. In a file beside them:
+src/tally.stet counts, src/burn_in.stet adds the "not counted" figures, and src/verdict.stet
+decides. src/parse.stet and src/report.stet read and write the text above. None of them does any
+I/O. In a file beside them:
 
 ```stet
-import ./tally { Event, Location, Tally }
+import ./burn_in { BurnIn }
+import ./tally { Event, Location }
 import ./verdict { Budget, judge }
 
 test "one error is too many for a budget of zero" {
-  var tally = Tally.new(Map.of_pairs([("A1", Set.of([0, 1]))]))
+  var burn_in = BurnIn.new(Map.of_pairs([("A1", Set.of([0, 1]))]))
   location = Location { slot: "A1", rank: 1 }
-  expect tally.record(Event { sequence: 1, location }) == :counted
-  expect tally.slots["A1"].errors == 1
-  expect judge(tally, Budget { rank: 0, machine: 10 }) == :reject(location)
+  expect burn_in.record(Event { sequence: 1, location }) == :counted
+  expect burn_in.tally.slots["A1"].errors == 1
+  expect judge(burn_in.tally, Budget { rank: 0, machine: 10 }) == :reject(location)
 }
 ```
 
 ## What's proved
 
-For any layout, events and budgets that the library is given:
+**Counting,** for any layout and any stream of events. A stream's *errors* are, of its events in the
+layout, the first with each sequence number.
 
-- Each slot's tally is the sum of its ranks', and the machine's is the sum of its slots'.
-- A new event in the layout adds one to the rank that it names, and to no other. Each rank's tally
-  is the number of events counted there, and no counted event is later dropped or moved.
-- An event outside the layout changes nothing, and the caller is told so.
-- An event whose sequence number is already counted changes nothing.
-- A machine is rejected exactly when some rank or its total is over budget.
+- Each rank's tally is the number of the stream's errors in that rank. Each slot's is the sum of its
+  ranks', and the machine's is the sum of its slots'.
+- An event outside the layout, or whose sequence number is already counted, changes no tally, and
+  the caller is told why.
+- Every event is in exactly one of four figures: the machine's tally, repeated, conflicting or
+  outside the layout. The last two are both zero exactly when every event's sequence number is
+  counted in the rank that the event names.
+- Later events never drop or move an error. Events that were seen before add none.
+
+**The verdict,** for any budgets.
+
+- A machine is rejected exactly when the stream's errors, in some rank or in all, are over budget.
 - The rank to replace has errors, and no rank has more.
+
+**Reading one line.**
+
+- A line is skipped only if it's blank or a comment.
+- A log's line that's accepted gives the sequence number, slot and rank that are written on it, and
+  a well-formed line is always accepted.
+- A layout's line that's accepted adds its slot with just the ranks that it lists, and leaves the
+  other slots alone.
+
+**The command,** once its options are accepted.
+
+- It reads every log that's named, in order. It gives no verdict unless the layout and all of the
+  logs were read with no failure and no line refused.
+- It judges by the layout that it read and the budgets that it was given. Every event that it read
+  is in the stream that it judges, and no other event is.
+- If it can't read its input or write its report, it exits with 2. Otherwise it exits with 1 if the
+  stream is over budget, with 0 if it isn't and every event is counted in the rank that it names,
+  and else with 3.
 
 ## What's only tested
 
-Reading the layout and the logs, printing the report and the warnings, and breaking a tie between
-ranks. Choosing the exit code from the verdict is proved, but the command around it is only tested:
-by examples, against a plain model on generated logs, on a failing disk, and on two million events.
+The proofs stop at these jobs:
+
+- Reading the options, and exiting with 2 for a bad one.
+- Splitting a file into lines, and passing each one on, once and in order. The proofs begin at the
+  lines that are passed on, and don't reach back to the bytes of a file.
+- Accepting a well-formed layout, and keeping the order of its slots and ranks.
+- Breaking a tie between ranks.
+- The words and figures that are printed, in the report, the warnings and the error messages.
+
+They're tested by examples, against a plain model on generated layouts and any number of logs, on a
+failing disk, and on two million events from a file and from a pipe.
+
+That a counter, such as a line number, doesn't overflow is checked at run time.
 
 NOTES.md has the open questions and the smaller rules.
