@@ -6,11 +6,11 @@ must only panic explicitly
 import cli
 import io
 import system
-import ./burn_in { BurnIn, Uncounted, is_over, no_error_is_hidden, verdict_follows_the_stream }
-import ./parse
-import ./report
-import ./tally { Event, Layout }
-import ./verdict { Budget, Verdict, judge }
+import error_budget { BurnIn, Uncounted, is_over, no_error_is_hidden, verdict_follows_the_stream }
+import error_budget/parse
+import error_budget/report
+import error_budget/tally { Event, Layout }
+import error_budget/verdict { Budget, Verdict, judge }
 
 // Tallies a server's corrected memory errors, and passes or rejects it. Exits with 0 for a pass,
 // 1 for a rejection, 2 if there's no verdict, and 3 for a pass that had warnings.
