@@ -6,9 +6,9 @@ rank to replace. It's a Stet library with a small command.
 
 ## Running it
 
-Build it with `stet release -o out/error-budget`. A layout has a line for each slot, with its name
-and then its ranks. A log has a line for each error, with its sequence number, slot and rank. Blank
-lines and lines that begin with `#` are skipped.
+Build it with `stet release`. A layout has a line for each slot, with its name and then its ranks. A
+log has a line for each error, with its sequence number, slot and rank. Blank lines and lines that
+begin with `#` are skipped.
 
 ```sh
 printf '%s\n' 'A1 0 1' 'B1 0' > layout.txt
@@ -45,14 +45,14 @@ A log of 20 million events takes about 4 seconds and 1.5 GB.
 
 ## Using the library
 
-src/tally.stet counts, src/burn_in.stet adds the "not counted" figures, and src/verdict.stet
-decides. src/parse.stet and src/report.stet read and write the text above. None of them does any
-I/O. In a file beside them:
+tally.stet counts, error_budget.stet adds the "not counted" figures, and verdict.stet decides.
+parse.stet and report.stet read and write the text above. None of them does any I/O. In your own
+project, run `stet add DIR lab/error_budget`, with this folder as DIR and any scope in place of `lab`.
 
 ```stet
-import ./burn_in { BurnIn }
-import ./tally { Event, Location }
-import ./verdict { Budget, judge }
+import lab/error_budget { BurnIn }
+import lab/error_budget/tally { Event, Location }
+import lab/error_budget/verdict { Budget, judge }
 
 test "one error is too many for a budget of zero" {
   var burn_in = BurnIn.new(Map.of_pairs([("A1", Set.of([0, 1]))]))

@@ -3,6 +3,10 @@
 # rank and one more in the last. The log is given twice.
 set -eu
 
+scratch=$(mktemp -d)
+trap 'rm -rf "$scratch"' EXIT
+cd "$scratch"
+
 awk 'BEGIN { for (slot = 0; slot < 48; slot++) print "DIMM_" slot, 0, 1, 2, 3 }' > layout
 awk 'BEGIN {
   for (n = 0; n < 1920000; n++) print n, "DIMM_" n % 48, int(n / 48) % 4

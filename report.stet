@@ -1,10 +1,12 @@
 // Words the tallies and the verdict for a test engineer.
 
+pub module
+
 must only panic explicitly
 
 import printf
 import unicode
-import ./burn_in { Uncounted }
+import ./error_budget { Uncounted }
 import ./tally { Event, Location, Outcome, Tally }
 import ./verdict { Budget, Verdict }
 

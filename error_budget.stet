@@ -1,5 +1,8 @@
 // Follows a whole burn-in: its tallies, and the events that were left out of them.
 
+pub module
+
+must be proved
 must only panic explicitly
 
 import ./tally { Event, Layout, Location, Outcome, Tally }

@@ -1,4 +1,4 @@
-import ./burn_in { BurnIn }
+import ./error_budget { BurnIn }
 import ./verdict { judge }
 
 fn event(sequence: u64, slot: Str, rank: Int) -> Event {

@@ -1,6 +1,8 @@
 // Reads the lines of a layout and of a log. In both, words are separated by spaces or tabs, and a
 // line is skipped if it's blank or begins with #. A later # is ordinary, as slots' names have them.
 
+pub module
+
 must only panic explicitly
 
 import ./tally { Event, Layout, Location, Rank }

@@ -1,5 +1,7 @@
 // Decides whether a machine passes burn-in.
 
+pub module
+
 must only panic explicitly
 
 import maps

@@ -4,9 +4,9 @@ must be proved
 must only panic explicitly
 
 import cli
+import error_budget { BurnIn, Uncounted, is_over, no_error_is_hidden, verdict_follows_the_stream }
 import io
 import system
-import error_budget { BurnIn, Uncounted, is_over, no_error_is_hidden, verdict_follows_the_stream }
 import error_budget/parse
 import error_budget/report
 import error_budget/tally { Event, Layout }

@@ -1,5 +1,7 @@
 // Counts corrected errors for each rank, each slot and the whole machine.
 
+pub module
+
 must only panic explicitly
 
 import maps
