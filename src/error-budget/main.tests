@@ -115,6 +115,15 @@ test "there's no verdict on a log that's damaged or missing" with scenarios {
   })
 }
 
+test "there's no verdict on a log that a crash left with a block of zeros" with scenarios {
+  with_tool(() => {
+    // The zeros took the end of the comment, and events 3 and 4, which would reject the machine.
+    zeros = "\u{0}".repeat(20)
+    ran = run_on("1 A1 0\n2 A1 0\n# hour{zeros}\n5 B1 0\n")
+    expect ran == no_verdict("-:3: the line has a zero byte, so the file is damaged or isn't UTF-8")
+  })
+}
+
 test "there's no verdict on a bad layout" with scenarios {
   with_tool(() => {
     write_file("layout", "A1 0\nA1 1\n")
