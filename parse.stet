@@ -20,6 +20,7 @@ pub table Problem | message: LogLine {
 // Adds a line such as "A1 0 1", which is a slot and then its ranks. An empty slot has none.
 pub fn add_layout_line(edit layout: Layout, line: [u8]) fails Problem {
   claim if fails { identical(layout, old layout) }
+  claim if succeeds { is_one_line(line) }
 
   // A line adds its slot, with just the ranks that it lists, and never replaces an earlier slot.
   claim every name, ranks in old layout { identical(layout.get(name), some(ranks)) }
@@ -68,6 +69,9 @@ spec fn lists_slot(words: [List<u8>], name: Str, ranks: Set<Rank>) -> Bool {
 pub fn log_line(line: [u8]) -> Event? fails Problem {
   spec parts = line.word_list()
 
+  // A comment never hides other lines, or the place where they were lost.
+  claim if succeeds { is_one_line(line) }
+
   // Only a blank line or a comment is skipped. Any other is refused, or is read as it's written.
   claim if succeeds { (result is none) == is_skipped(line) }
   claim if succeeds and result is some(event) {
@@ -96,6 +100,10 @@ spec fn is_event(words: [List<u8>]) -> Bool {
     and value_of_digits(words[0], 10) < 1 << 64
     and parsed_int(words[2]) is some(rank)
     and -(1 << 63) <= rank < 1 << 63
+}
+
+spec fn is_one_line(line: [u8]) -> Bool {
+  not line.has(0) and not line.trim().has('\r') and not line.trim().has('\n')
 }
 
 spec fn is_skipped(line: [u8]) -> Bool {

@@ -41,6 +41,11 @@ test "a comment can't swallow a log whose lines end with just CR" {
   expect log_line("# burn-in\r1 A1 0\r") fails :bad_line_end
 }
 
+test "several lines can't pass for one" {
+  expect log_line("# burn-in\n1 A1 0\n") fails _
+  expect layout_of(["A1 0\n1 2"]) fails _
+}
+
 test "any event reads back from its line" (sequence: u64, slot: u16, rank: Rank) {
   expect log_line("{sequence} DIMM#{slot} {rank}") == event(sequence, "DIMM#{slot}", rank)
 }

@@ -124,6 +124,18 @@ test "there's no verdict on a log that a crash left with a block of zeros" with 
   })
 }
 
+test "there's no verdict if any part of a layout or a log is zeroed" with scenarios {
+  with_tool(() => {
+    (name, text) = each(("layout", "# a\nA1 0\nB1\n"), ("log", "1 A1 0\n# a\n2 A1 0\n"))
+    start = each(0..text.size)
+    end = each(start + 1..=text.size)
+    write_file("log", "")
+    write_file(name, text[..start] + "\u{0}".repeat(end - start) + text[end..])
+    ran = run_command("{budgets} layout log")
+    expect ran.exit_code == 2 and ran.stdout == ""
+  })
+}
+
 test "there's no verdict on a bad layout" with scenarios {
   with_tool(() => {
     write_file("layout", "A1 0\nA1 1\n")
