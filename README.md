@@ -85,6 +85,7 @@ layout, the first with each sequence number.
 **Reading one line.**
 
 - A line is skipped only if it's blank or a comment.
+- A line with a zero byte, or with a CR or LF inside it, is refused, even if it's a comment.
 - A log's line that's accepted gives the sequence number, slot and rank that are written on it, and
   a well-formed line is always accepted.
 - A layout's line that's accepted adds its slot with just the ranks that it lists, and leaves the

@@ -10,6 +10,8 @@ import ./tally { Event, Layout, Location, Rank }
 pub table Problem | message: LogLine {
   not_utf8        | "the line isn't UTF-8"
   bad_line_end    | "a line must end with LF or CR LF"
+  several_lines   | "expected one line at a time"
+  zero_byte       | "the line has a zero byte, so the file is damaged or isn't UTF-8"
   not_an_event    | "expected SEQUENCE SLOT RANK"
   bad_sequence    | "a sequence number must be a whole number from 0 to 2^64 - 1"
   bad_rank        | "a rank must be a whole number that fits in 64 bits"
@@ -82,7 +84,7 @@ pub fn log_line(line: [u8]) -> Event? fails Problem {
   }
 
   // A well-formed line is never refused.
-  claim if line.utf8() is not none and not line.trim().has('\r') and is_event(parts) { succeeds }
+  claim if line.utf8() is not none and is_one_line(line) and is_event(parts) { succeeds }
 
   words = words_of(line)
   if words.is_empty() { return none }
@@ -111,13 +113,17 @@ spec fn is_skipped(line: [u8]) -> Bool {
 }
 
 fn words_of(line: [u8]) -> List<Str> fails Problem {
+  claim if succeeds { is_one_line(line) }
   claim if succeeds { result.is_empty() == is_skipped(line) }
   claim if succeeds and not is_skipped(line) {
     result.size == line.word_list().size
       and every i, word in result { word.bytes == line.word_list()[i] }
   }
 
-  // A log whose lines end with just CR arrives as one line, which could pass for one long comment.
+  // Each of these could make many lines pass for one long comment. A crash can leave zeros in place
+  // of a block of lines, and a log whose lines end with just CR arrives as one line.
+  if line.has(0) { fail :zero_byte }
+  if line.trim().has('\n') { fail :several_lines }
   if line.trim().has('\r') { fail :bad_line_end }
   if line.trim_start().starts_with("#") { return [] }
   text = line.utf8() else fail :not_utf8

@@ -42,8 +42,8 @@ test "a comment can't swallow a log whose lines end with just CR" {
 }
 
 test "several lines can't pass for one" {
-  expect log_line("# burn-in\n1 A1 0\n") fails _
-  expect layout_of(["A1 0\n1 2"]) fails _
+  expect log_line("# burn-in\n1 A1 0\n") fails :several_lines
+  expect layout_of(["A1 0\n1 2"]) fails :several_lines
 }
 
 test "any event reads back from its line" (sequence: u64, slot: u16, rank: Rank) {
