@@ -37,6 +37,14 @@ test "logs that overlap count each event once" with scenarios {
   })
 }
 
+test "a layout that's joined from files saved on Windows keeps every slot" with scenarios {
+  with_tool(() => {
+    write_file("layout", "\u{feff}A1 0 1\r\n" + "\u{feff}B1 0\r\n")
+    ran = run_on("1 B1 0\n2 B1 0\n3 B1 0\n")
+    expect ran.exit_code == 1 and ran.stdout.ends_with("verdict: reject, replace slot B1 rank 0\n")
+  })
+}
+
 test "bad memory is found in any one of many logs" with scenarios {
   with_tool(() => {
     days = day_names(12)
