@@ -307,3 +307,36 @@ fn log_text(log: [Line]) -> Text {
 fn marked(errors: Int, budget: Int) -> Text {
   if errors > budget { "{errors} over budget" } else { "{errors}" }
 }
+
+// A part of a file. Any part may be empty, and may have been saved on Windows.
+data Part { lines: Few, has_mark: Bool, has_cr: Bool }
+
+test "a layout or a log reads the same when it's joined from parts" (parts: List<Part>)
+    with scenarios {
+  layout = ["A1 0 1", "# CPU 1", "B1 0", "", "B2"]
+  log = ["1 B1 0", "# hour 2", "2 A1 1", "", "3 B1 0", "4 C1 0", "5 B1 0"]
+  with_tool(() => {
+    write_file("layout", layout.join("\n"))
+    right = run_on(log.join("\n"))
+    expect right.exit_code == 1
+
+    write_file("layout", joined(layout, parts))
+    expect run_on(joined(log, parts)) == right
+  })
+}
+
+// Any lines that the parts leave over come last.
+fn joined(lines: [Str], parts: [Part]) -> Text {
+  var text = "", rest = lines
+  for piece in parts {
+    if piece.has_mark { text.add("\u{feff}") }
+    taken = rest.first_items(piece.lines)
+    for line in taken {
+      text.add(if piece.has_cr { "{line}\r\n" } else { "{line}\n" })
+    }
+
+    rest = rest[taken.size..]
+  }
+
+  text + rest.join("\n")
+}
