@@ -37,8 +37,8 @@ SPEC.md leaves these open. Each says what the program does today.
   all. A slot with no ranks is an empty slot.
 - At least one log has to be named. An empty log passes.
 - Every line outside the layout gets a warning, even if it repeats an earlier one.
-- Files are UTF-8, with or without a byte-order mark. A CR inside a line is refused, and so is a
-  file whose lines end with just CR.
+- Files are UTF-8. Byte-order marks are ignored at the start of any line, so files can be joined.
+- A CR inside a line is refused, and so is a file whose lines end with just CR.
 - A zero byte is refused, even in a comment, since a crash can leave zeros in place of lines.
 - A file's last line needs no line end. So a log that's cut off between lines, or inside a rank's
   digits, looks whole.

@@ -82,7 +82,7 @@ layout, the first with each sequence number.
 - A machine is rejected exactly when the stream's errors, in some rank or in all, are over budget.
 - The rank to replace has errors, and no rank has more.
 
-**Reading one line.**
+**Reading one line,** after any byte-order marks at its start.
 
 - A line is skipped only if it's blank or a comment.
 - A line with a zero byte, or with a CR or LF inside it, is refused, even if it's a comment.

@@ -1,11 +1,14 @@
 // Reads the lines of a layout and of a log. In both, words are separated by spaces or tabs, and a
 // line is skipped if it's blank or begins with #. A later # is ordinary, as slots' names have them.
+// Byte-order marks at the start of a line are ignored.
 
 pub module
 
 must only panic explicitly
 
 import ./tally { Event, Layout, Location, Rank }
+
+const byte_order_mark = "\u{feff}"
 
 pub table Problem | message: LogLine {
   not_utf8        | "the line isn't UTF-8"
@@ -21,20 +24,22 @@ pub table Problem | message: LogLine {
 
 // Adds a line such as "A1 0 1", which is a slot and then its ranks. An empty slot has none.
 pub fn add_layout_line(edit layout: Layout, line: [u8]) fails Problem {
+  spec content = unmarked(line)
+
   claim if fails { identical(layout, old layout) }
-  claim if succeeds { is_one_line(line) }
+  claim if succeeds { is_one_line(content) }
 
   // A line adds its slot, with just the ranks that it lists, and never replaces an earlier slot.
   claim every name, ranks in old layout { identical(layout.get(name), some(ranks)) }
-  claim if is_skipped(line) {
+  claim if is_skipped(content) {
     identical(layout, old layout)
   } else if succeeds {
     layout.size == (old layout).size + 1 and any name, ranks in layout {
-      not (old layout).has(name) and lists_slot(line.word_list(), name, ranks)
+      not (old layout).has(name) and lists_slot(content.word_list(), name, ranks)
     }
   }
 
-  words = words_of(line)
+  words = words_of(without_marks(line))
   name = words.first() else return
   if layout.has(name) { fail :repeated_slot }
 
@@ -52,7 +57,7 @@ pub fn add_layout_line(edit layout: Layout, line: [u8]) fails Problem {
     if not ranks.add(rank_of(word)) { fail :repeated_rank }
   }
 
-  prove lists_slot(line.word_list(), name, ranks)
+  prove lists_slot(content.word_list(), name, ranks)
   layout[name] = ranks
 }
 
@@ -69,13 +74,14 @@ spec fn lists_slot(words: [List<u8>], name: Str, ranks: Set<Rank>) -> Bool {
 
 // Reads a line such as "17 A1 0". Returns none for a blank line or a comment.
 pub fn log_line(line: [u8]) -> Event? fails Problem {
-  spec parts = line.word_list()
+  spec content = unmarked(line)
+  spec parts = content.word_list()
 
   // A comment never hides other lines, or the place where they were lost.
-  claim if succeeds { is_one_line(line) }
+  claim if succeeds { is_one_line(content) }
 
   // Only a blank line or a comment is skipped. Any other is refused, or is read as it's written.
-  claim if succeeds { (result is none) == is_skipped(line) }
+  claim if succeeds { (result is none) == is_skipped(content) }
   claim if succeeds and result is some(event) {
     parts.size == 3
       and value_of_digits(parts[0], 10) == event.sequence
@@ -84,9 +90,9 @@ pub fn log_line(line: [u8]) -> Event? fails Problem {
   }
 
   // A well-formed line is never refused.
-  claim if line.utf8() is not none and is_one_line(line) and is_event(parts) { succeeds }
+  claim if content.utf8() is not none and is_one_line(content) and is_event(parts) { succeeds }
 
-  words = words_of(line)
+  words = words_of(without_marks(line))
   if words.is_empty() { return none }
 
   // A fourth word is refused because it might be a count, and ignoring that would hide errors.
@@ -110,6 +116,24 @@ spec fn is_one_line(line: [u8]) -> Bool {
 
 spec fn is_skipped(line: [u8]) -> Bool {
   line.word_list().is_empty() or line.trim_start().starts_with("#")
+}
+
+spec fn unmarked(line: [u8]) -> [u8] {
+  if line.starts_with("\u{feff}") { unmarked(line[3..]) } else { line }
+}
+
+// Files that were joined each bring their own mark, and an empty one brings nothing else.
+fn without_marks(line: [u8]) -> [u8] {
+  claim result == unmarked(line)
+
+  var content = line
+  while content.strip_prefix(byte_order_mark) is some(rest) {
+    invariant unmarked(content) == unmarked(line)
+
+    content = rest
+  }
+
+  content
 }
 
 fn words_of(line: [u8]) -> List<Str> fails Problem {

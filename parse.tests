@@ -52,5 +52,5 @@ test "any event reads back from its line" (sequence: u64, slot: u16, rank: Rank)
 
 test "no line is silently skipped, unless it's blank or a comment" (line: List<u8>) {
   found = log_line(line) catch _ { return }
-  expect found is not none or line.trim().first() is none | some('#')
+  expect found is not none or without_marks(line).trim().first() is none | some('#')
 }
