@@ -49,6 +49,14 @@ fn read_layout(file: cli.File) -> Layout {
     any _, ranks in result { ranks.size > 0 }
   }
 
+  // The layout is just what its lines built: it starts empty, and only they change it.
+  claim before parse.add_layout_line(given, _) {
+    if parse.add_layout_line called { was_built(given) } else { given.is_empty() }
+  }
+
+  claim if succeeds { was_built(result) }
+
+  proof maps_go_by_entries()
   var layout: Layout = Map()
   read_lines(file.path(), file.text(), (line, _) => parse.add_layout_line(edit layout, line))
   if layout.all((_, ranks) => ranks.is_empty()) {
@@ -58,11 +66,18 @@ fn read_layout(file: cli.File) -> Layout {
   layout
 }
 
+spec fn was_built(layout: Layout) -> Bool {
+  last parse.add_layout_line(built, _) returned _ and identical(built, layout)
+}
+
 fn read_log(log: cli.FileOrDash, edit burn_in: BurnIn) {
   claim before io.reader_or_stdin(path) { identical(path, log.path()) }
   claim if succeeds {
     io.Reader.each_line returned _ and parse.log_line never failed
   }
+
+  // A log that opens and is read to its end is never refused afterward.
+  claim if fails { io.reader_or_stdin failed _ or io.Reader.each_line failed _ }
 
   // The burn-in keeps what it had, and gains just the events that were read.
   claim identical(burn_in.layout, old burn_in.layout)
@@ -148,6 +163,11 @@ fn run(options: Options) -> u8 {
     read_log.calls.size == options.logs.size and read_log never failed
   }
 
+  // Only trouble in reading or writing can stop the verdict.
+  claim if fails {
+    read_layout failed _ or read_log failed _ or io.write_stdout failed _
+  }
+
   // What's judged is the layout and the budgets that were given, and the events of all the logs.
   claim if succeeds { conclude returned result }
   claim before conclude(_, budget) {
@@ -175,7 +195,11 @@ fn run(options: Options) -> u8 {
   conclude(burn_in, Budget { rank: options.rank_budget, machine: options.machine_budget })
 }
 
-fn say(message: Str) { Log.line("error-budget: {system.unquoted_line(message)}") }
+fn say(message: Str) {
+  claim Log.line called
+
+  Log.line("error-budget: {system.unquoted_line(message)}")
+}
 
 fn main() -> u8 {
   // Once the options are accepted, the exit code is the verdict's, or 2 if there's no verdict.
