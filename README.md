@@ -41,7 +41,7 @@ and for each conflict, which is a sequence number that's already counted in anot
 | 2 | No verdict: a bad option, input that couldn't be read, or a report that couldn't be written |
 | 3 | Pass, but with warnings, so errors may be missing from the tallies |
 
-A log of 20 million events takes about 4 seconds and 1.5 GB.
+A log of 20 million events takes about 4 seconds and 1.5 GB. If memory runs out, it exits with 102.
 
 ## Using the library
 
@@ -60,8 +60,12 @@ test "one error is too many for a budget of zero" {
   expect burn_in.record(Event { sequence: 1, location }) == :counted
   expect burn_in.tally.slots["A1"].errors == 1
   expect judge(burn_in.tally, Budget { rank: 0, machine: 10 }) == :reject(location)
+  expect not burn_in.uncounted.may_hide_errors()
 }
 ```
+
+`judge` sees only what was counted, so check `may_hide_errors` before you trust a pass. It's what
+makes the command exit with 3.
 
 ## What's proved
 
@@ -95,11 +99,11 @@ layout, the first with each sequence number.
 
 - It reads every log that's named, in order. It gives no verdict unless the layout and all of the
   logs were read with no failure and no line refused.
-- It judges by the layout that it read and the budgets that it was given. Every event that it read
-  is in the stream that it judges, and no other event is.
-- If it can't read its input or write its report, it exits with 2. Otherwise it exits with 1 if the
-  stream is over budget, with 0 if it isn't and every event is counted in the rank that it names,
-  and else with 3.
+- It judges by the budgets that it was given, and by just what the layout's lines built. Every event
+  that it read is in the stream that it judges, and no other event is.
+- If it can't read its input, refuses it or can't write its report, it exits with 2. Otherwise it
+  exits with 1 if the stream is over budget, with 0 if it isn't and every event is counted in the
+  rank that it names, and else with 3.
 
 ## What's only tested
 
@@ -108,12 +112,13 @@ The proofs stop at these jobs:
 - Reading the options, and exiting with 2 for a bad one.
 - Splitting a file into lines, and passing each one on, once and in order. The proofs begin at the
   lines that are passed on, and don't reach back to the bytes of a file.
-- Accepting a well-formed layout, and keeping the order of its slots and ranks.
+- Accepting every well-formed file, and keeping the order of a layout's slots and ranks.
 - Breaking a tie between ranks.
 - The words and figures that are printed, in the report, the warnings and the error messages.
 
 They're tested by examples, against a plain model on generated layouts and any number of logs, on a
-failing disk, and on two million events from a file and from a pipe.
+failing disk, on zeroed and joined files, and on two million events from a file and from a pipe. A
+script also uses the library from another project.
 
 That a counter, such as a line number, doesn't overflow is checked at run time.
 
