@@ -127,11 +127,7 @@ fn without_marks(line: [u8]) -> [u8] {
   claim result == unmarked(line)
 
   var content = line
-  while content.strip_prefix(byte_order_mark) is some(rest) {
-    invariant unmarked(content) == unmarked(line)
-
-    content = rest
-  }
+  while content.strip_prefix(byte_order_mark) is some(rest) { content = rest }
 
   content
 }
